@@ -34,6 +34,17 @@ pub data Scan {
   new_number: Text = "",  // empty unless a handover or a relabeling names one
 }
 
+// Returns the label that the parcel travels under after this scan, if the scan names a new one.
+pub fn Scan.next_label(self) -> Label? {
+  if @new_number.is_empty() { return none }
+  if @event is :handed_over { return Label { carrier: :local, number: @new_number } }
+  if @event is :relabeled {
+    return Label { carrier: @label.carrier, number: @new_number }
+  }
+
+  none
+}
+
 fn Scan.sort_key(self) -> (Moment, Int, Int, Text, Text, Text, Text) {
   (@at, Int(@event), Int(@label.carrier), @label.number, @code, @place, @new_number)
 }
