@@ -8,6 +8,13 @@ pub fn Answers.new() -> Answers { Answers { timelines: Map() } }
 
 // `arrived` is empty if the carrier doesn't know the number. If it didn't answer, record nothing.
 pub fn Answers.record(edit self, label: Label, arrived: [Scan]) {
+  claim @has(label) and @about(label) == timeline(arrived)
+  claim every other: Label {
+    if other != label {
+      @has(other) == (old self).has(other) and @about(other) == (old self).about(other)
+    }
+  }
+
   @timelines[label] = timeline(arrived)
 }
 

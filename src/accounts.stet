@@ -1,0 +1,36 @@
+// One account of each order: its verdict, and the trails that led to it.
+import ./answers { Answers }
+import ./orders { Order }
+import ./trail { Trail, follow }
+import ./verdict { Progress, Status, judge_order, judge_parcel }
+
+pub data ParcelAccount { trail: Trail, progress: Progress }
+pub data Account { id: Text, status: Status, parcels: List<ParcelAccount> }
+
+pub fn account_for(order: Order, answers: Answers, now: Moment, patience: Duration) -> Account {
+  claim result.id == order.id
+  claim result.parcels.map(parcel => parcel.trail.parcel) == order.parcels
+
+  // The harm to avoid is that the desk stops looking for something that the customer doesn't have.
+  claim if result.status == :delivered {
+    every parcel in result.parcels { has_reached_customer(parcel.trail, answers, now) }
+  }
+
+  parcels = order.parcels.map(parcel => {
+    trail = follow(parcel, answers)
+    ParcelAccount { progress: judge_parcel(trail, now, patience), trail }
+  })
+
+  Account { id: order.id, status: judge_order(parcels.map(parcel => parcel.progress)), parcels }
+}
+
+// This goes back to what the carriers said, and doesn't trust the trail's own list of scans to have
+// every return.
+spec fn has_reached_customer(trail: Trail, answers: Answers, now: Moment) -> Bool {
+  trail.scans.any(scan => scan.event == :delivered and trail.parcel.shipped <= scan.at <= now)
+    and every leg in trail.legs {
+      answers.has(leg.label) and every scan in answers.about(leg.label) {
+        if scan.at >= leg.since { scan.event is not :return_started | :back_at_sender }
+      }
+    }
+}
