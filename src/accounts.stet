@@ -7,6 +7,10 @@ import ./verdict { Progress, Status, judge_order, judge_parcel }
 pub data ParcelAccount { trail: Trail, progress: Progress }
 pub data Account { id: Text, status: Status, parcels: List<ParcelAccount> }
 
+pub fn Account.is_complete(self) -> Bool {
+  @parcels.all(parcel => parcel.trail.legs.all(leg => leg.is_answered))
+}
+
 pub fn account_for(order: Order, answers: Answers, now: Moment, patience: Duration) -> Account {
   claim result.id == order.id
   claim result.parcels.map(parcel => parcel.trail.parcel) == order.parcels
