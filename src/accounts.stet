@@ -1,7 +1,7 @@
 // One account of each order: its verdict, and the trails that led to it.
 import ./answers { Answers }
 import ./orders { Order }
-import ./trail { Trail, follow }
+import ./trail { Issues, Trail, follow }
 import ./verdict { Progress, Status, judge_order, judge_parcel }
 
 pub data ParcelAccount { trail: Trail, progress: Progress }
@@ -11,17 +11,39 @@ pub fn Account.is_complete(self) -> Bool {
   @parcels.all(parcel => parcel.trail.legs.all(leg => leg.is_answered))
 }
 
-pub fn account_for(order: Order, answers: Answers, now: Moment, patience: Duration) -> Account {
-  claim result.id == order.id
-  claim result.parcels.map(parcel => parcel.trail.parcel) == order.parcels
-
-  // The harm to avoid is that the desk stops looking for something that the customer doesn't have.
-  claim if result.status == :delivered {
-    every parcel in result.parcels { has_reached_customer(parcel.trail, answers, now) }
+pub fn account_for_all(
+  orders: [Order],
+  answers: Answers,
+  now: Moment,
+  patience: Duration,
+) -> List<Account> {
+  // No order or parcel is left out.
+  claim result.size == orders.size
+  claim every i, account in result {
+    account.id == orders[i].id
+      and account.parcels.map(parcel => parcel.trail.parcel) == orders[i].parcels
   }
 
+  // The harm to avoid is that the desk stops looking for something that the customer doesn't have.
+  claim every account in result {
+    if account.status == :delivered {
+      every parcel in account.parcels { has_reached_customer(parcel.trail, answers, now) }
+    }
+  }
+
+  issues = Issues.among(orders.flat_map(order => order.parcels), answers)
+  orders.map(order => account_for(order, answers, issues, now, patience))
+}
+
+fn account_for(
+  order: Order,
+  answers: Answers,
+  issues: Issues,
+  now: Moment,
+  patience: Duration,
+) -> Account {
   parcels = order.parcels.map(parcel => {
-    trail = follow(parcel, answers)
+    trail = follow(parcel, answers, issues)
     ParcelAccount { progress: judge_parcel(trail, now, patience), trail }
   })
 
@@ -34,7 +56,7 @@ spec fn has_reached_customer(trail: Trail, answers: Answers, now: Moment) -> Boo
   trail.scans.any(scan => scan.event == :delivered and trail.parcel.shipped <= scan.at <= now)
     and every leg in trail.legs {
       answers.has(leg.label) and every scan in answers.about(leg.label) {
-        if scan.at >= leg.since { scan.event is not :return_started | :back_at_sender }
+        if leg.spans(scan.at) { scan.event is not :return_started | :back_at_sender }
       }
     }
 }

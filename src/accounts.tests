@@ -9,7 +9,8 @@ const order = Order {
 }
 
 fn account_with(scanned: [Scan]) -> Account {
-  account_for(order, answers_with(scanned, unknown: ["A", "B", "C", "L1", "L2"]), hour(6), 2h)
+  answers = answers_with(scanned, unknown: ["A", "B", "C", "L1", "L2"])
+  account_for_all([order], answers, hour(6), 2h)[0]
 }
 
 // There are few numbers and times, so that generated scans often tie, repeat and lead to each
@@ -27,6 +28,39 @@ test "an order is delivered with its last parcel" {
   first = [scan("A", 3, :delivered), scan("B", 5, :handed_over, to: "L1")]
   expect account_with(first).status == :partly_delivered
   expect account_with(first + [scan("L1", 6, :delivered)]).status == :delivered
+}
+
+// Each order has one parcel, which is given as its number and the hour when it shipped.
+fn statuses(parcels: [(Str, Int)], scanned: [Scan]) -> List<Status> {
+  orders = parcels.map(((number, at)) => Order {
+    id: number,
+    parcels: [Parcel { number, shipped: hour(at) }],
+  })
+
+  account_for_all(orders, answers_with(scanned), hour(100), 24h).map(account => account.status)
+}
+
+test "a lost parcel isn't delivered along with a later one that got its number" {
+  expect statuses(
+    [("A", 1), ("A", 50)],
+    [scan("A", 2, :in_transit), scan("A", each(50, 60), :delivered)],
+  ) == [:stalled, :delivered]
+
+  local_reuse = [
+    scan("A", 2, :handed_over, to: "L1"),
+    scan("B", 55, :handed_over, to: "L1"),
+    scan("L1", 60, :delivered),
+  ]
+  expect statuses([("B", 50), ("A", 1)], local_reuse) == [:delivered, :stalled]
+}
+
+test "a delivered parcel doesn't turn back with a later one that got its number" {
+  expect statuses([("A", 1), ("A", 50)], [scan("A", 2, :delivered), scan("A", 60, :return_started)])
+    == [:delivered, :returning]
+}
+
+test "orders that shipped in one box share its scans" {
+  expect statuses([("A", 1), ("A", 1)], [scan("A", 2, :delivered)]) == [:delivered, :delivered]
 }
 
 test "the order of arrival changes nothing" (sightings: List<Sighting>, seed: u64) {

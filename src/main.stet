@@ -3,7 +3,7 @@
 // Tells a shop's support desk which orders need attention, from two carriers' tracking scans.
 import cli
 import io
-import ./accounts { account_for }
+import ./accounts { account_for_all }
 import ./local
 import ./long_distance
 import ./lookup { Carriers }
@@ -36,7 +36,7 @@ fn main() -> u8 {
 
   // The clock is read last, so that a scan made during the lookup isn't in the future.
   now = Clock.now()
-  accounts = placed.map(order => account_for(order, answers, now, 24h * options.stall_days))
+  accounts = account_for_all(placed, answers, now, 24h * options.stall_days)
   io.write_stdout(report.render(accounts, now)) catch e {
     return io.report(3, "parcels: the report was lost: {e}")
   }

@@ -72,6 +72,12 @@ fn leg_notes(leg: Leg) -> List<Text> {
     )
   }
 
+  if leg.until is some(until) {
+    notes.push(
+      "Ignored any scans of {number} from {minute(until)} on, when another parcel got that number."
+    )
+  }
+
   if leg.scans.is_empty() {
     notes.push("The {carrier} hasn't scanned this parcel as {number}.")
   }

@@ -1,4 +1,4 @@
-import ./accounts { account_for }
+import ./accounts { account_for_all }
 import ./orders { Order }
 import ./samples { answers_with, hour, scan }
 import ./trail { Parcel }
@@ -9,7 +9,7 @@ fn order(id: Str, numbers: [Str]) -> Order {
 
 fn report_on(orders: [Order], scanned: [Scan]) -> Text {
   answers = answers_with(scanned.map(one => Scan { ..one, code: "X" }), unknown: ["L1"])
-  render(orders.map(one => account_for(one, answers, hour(12), 5h)), hour(12))
+  render(account_for_all(orders, answers, hour(12), 5h), hour(12))
 }
 
 test "orders that need attention come first, with the scans behind each verdict" {
@@ -47,6 +47,13 @@ test "orders that need attention come first, with the scans behind each verdict"
         The long-distance carrier gave no answer about D.
 
     """
+}
+
+test "a number that a later order took over is pointed out" {
+  later = Order { id: "2", parcels: [Parcel { number: "A", shipped: hour(8) }] }
+  expect report_on([order("1", ["A"]), later], [scan("A", 9, :delivered)]).contains(
+    "Ignored any scans of A from 1970-01-01 08:00 on, when another parcel got that number."
+  )
 }
 
 test "a carrier's text can't add a line to the report" {
