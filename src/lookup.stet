@@ -7,6 +7,7 @@ import ./scans { Carrier, Label, Scan }
 import ./trail { Parcel, follow }
 
 const calls_at_once = 8
+const calls_in_a_round = 32
 
 pub data Carriers { long_distance: LongDistance, local: Local }
 
@@ -26,10 +27,23 @@ fn Carriers.call(self, carrier: Carrier, numbers: [Text]) -> Map<Text, List<Scan
   }
 }
 
+// Gives up on the carrier once a whole round of calls has failed. Otherwise one that hangs would
+// hold up the report for hours, with a timeout for each parcel.
 fn Carriers.ask(self, carrier: Carrier, numbers: [Text], edit answers: Answers) {
   batches = numbers.chunks(batch_size(carrier)).list()
-  for found in tasks.map(batches, max_tasks: calls_at_once, batch => @call(carrier, batch)) {
-    for number, arrived in found { answers.record(Label { carrier, number }, arrived) }
+  var is_down = false
+  for round in batches.chunks(calls_in_a_round) {
+    if is_down {
+      return Log.line(
+        "parcels: the {carrier.title} carrier seems to be down, so its other numbers are skipped"
+      )
+    }
+
+    replies = tasks.map(round, max_tasks: calls_at_once, batch => @call(carrier, batch))
+    is_down = replies.all(found => found.is_empty())
+    for found in replies {
+      for number, arrived in found { answers.record(Label { carrier, number }, arrived) }
+    }
   }
 }
 

@@ -157,6 +157,31 @@ test "numbers are asked about in batches, each once" {
   })
 }
 
+fn hand_over_orders(count: Size) {
+  write_orders(List.filled_by(count, i => "{i},N{i}"))
+  for i in 0..count { far_scan("N{i}", 28, "HO", to: "L{i}") }
+}
+
+test "a carrier that hangs is given up on within a few minutes" {
+  with_carriers(() => {
+    hand_over_orders(300)
+    set_peer("near", :stall)
+    started = Clock.now()
+    run = run_command("orders.csv")
+    expect Clock.now() - started < 3m
+    expect run.exit_code == 1 and run.stdout.starts_with("300 orders: 300 unchecked.")
+    expect run.stderr.contains("the local carrier seems to be down")
+  })
+}
+
+test "a carrier that knows none of the numbers isn't taken to be down" {
+  with_carriers(() => {
+    hand_over_orders(70)
+    run = run_command("orders.csv")
+    expect run.exit_code == 0 and run.stdout.starts_with("70 orders: 70 moving.")
+  })
+}
+
 test "a bad file or option is refused before any call" {
   with_carriers(() => {
     write_orders(["1,A", "1,"])
