@@ -63,6 +63,19 @@ fn leg_under(label: Label, since: Moment, answers: Answers, issues: Issues) -> L
   }
 }
 
+// Returns when the parcel got a label that a scan named at `named_at`. That scan may have been made
+// late. A number isn't reused while it's on its way back, so a return that was under way by then is
+// this parcel's. If it were ignored, its arrival at the sender could pass for a delivery.
+fn first_had(scanned: [Scan], named_at: Moment, shipped: Moment) -> Moment {
+  earlier = scanned.filter(scan => shipped <= scan.at < named_at)
+  open_return = earlier.first_where(
+    scan => scan.event is :return_started
+      and not earlier.any(end => end.event is :delivered | :back_at_sender and end.at >= scan.at)
+  )
+
+  open_return?.at else named_at
+}
+
 fn leads_elsewhere(scan: Scan, legs: [Leg]) -> Bool {
   scan.next_label() is some(next) and not legs.any(leg => leg.label == next)
 }
@@ -87,9 +100,15 @@ pub fn follow(parcel: Parcel, answers: Answers, issues: Issues = Issues {}) -> T
     if scan.next_label() is some(next) { result.legs.any(leg => leg.label == next) }
   }
 
-  // A later leg begins with a scan that names its label.
+  // A later leg begins with a scan that names its label, or with a return that began before that.
   claim every leg in result.legs[1..] {
-    any scan in result.scans { scan.next_label() == leg.label and scan.at == leg.since }
+    any scan in result.scans {
+      scan.next_label() == leg.label
+        and (scan.at == leg.since
+          or (leg.since < scan.at
+            and answers.about(leg.label)
+              .any(start => start.event == :return_started and start.at == leg.since)))
+    }
   }
 
   // No scan of a label that it had is left out, and no missing answer goes unnoticed.
@@ -108,7 +127,8 @@ pub fn follow(parcel: Parcel, answers: Answers, issues: Issues = Issues {}) -> T
   // The earliest link goes first, so that a label that's named twice counts from the first time.
   while scans.first_where(scan => leads_elsewhere(scan, legs)) is some(link) {
     next = link.next_label() else panic("a scan that leads elsewhere names a label")
-    leg = leg_under(next, link.at, answers, issues)
+    since = first_had(answers.about(next), link.at, parcel.shipped)
+    leg = leg_under(next, since, answers, issues)
     scans = timeline(scans + leg.scans)
     legs.push(leg)
   }

@@ -47,6 +47,24 @@ test "a delivery under a return's new label is to the sender" {
   expect progress_of(scanned) == :returning(hour(20))
 }
 
+test "a return counts even if the handover was scanned after it began" {
+  scanned = [
+    scan("L1", 19, :return_started),
+    scan("A", 20, :handed_over, to: "L1"),
+    scan("L1", 40, :delivered),
+  ]
+  expect progress_of(scanned) == :returning(hour(19))
+}
+
+test "a return that ended before the handover is an older shipment's" {
+  older = [
+    scan("L1", 15, :return_started),
+    scan("L1", 19, each(Event.delivered, Event.back_at_sender)),
+  ]
+  expect progress_of(older + [scan("A", 20, :handed_over, to: "L1"), scan("L1", 40, :delivered)])
+    == :delivered(hour(40))
+}
+
 test "an older shipment's delivery or return doesn't count" {
   older = scan("A", 9, each(Event.delivered, Event.back_at_sender))
   expect progress_of([older, scan("A", 90, :in_transit)]) == :moving(hour(90))
