@@ -2,6 +2,7 @@
 //
 // Tells a shop's support desk which orders need attention, from two carriers' tracking scans.
 import cli
+import client
 import io
 import ./accounts { account_for_all }
 import ./local
@@ -32,7 +33,10 @@ fn main() -> u8 {
     return io.report(2, "parcels: {e}")
   }
 
-  answers = carriers.look_up(placed.flat_map(order => order.parcels))
+  // The lookup logs each failed call itself, with the numbers that it was about.
+  answers = with Http = client.new_pool(quiet: true) {
+    carriers.look_up(placed.flat_map(order => order.parcels))
+  }
 
   // The clock is read last, so that a scan made during the lookup isn't in the future.
   now = Clock.now()

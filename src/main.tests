@@ -124,7 +124,10 @@ test "when the local carrier is down, only the orders that it has are unchecked"
     run = run_command("orders.csv")
     expect verdicts(run)
       == ["4: stalled", "1: unchecked", "3: unchecked", "5: unchecked", morning_verdicts[2]]
-    expect run.exit_code == 1 and run.stderr.contains("local carrier gave no answer")
+    expect run.exit_code == 1
+    expect run.stderr.lines()
+        .map(line => line.starts_with("parcels: the local carrier gave no answer"))
+      == [true, true, true]
   })
 }
 
